@@ -1,0 +1,48 @@
+fn read_hours(text: Str) -> Hours? {
+  Hours.of(text.words().map(word => Shift.read(word) else panic("that isn't a shift")))
+}
+
+// Reads shifts that are separated by spaces.
+pub fn hours(text: Str) -> Hours { read_hours(text) else panic("those shifts are out of order") }
+
+fn halves_of(text: Str) -> Text {
+  (first, second) = hours(text).halves()
+  "{first} / {second}"
+}
+
+test "a shift may end at midnight, or run past it" {
+  expect Shift.read("9:00-12:30") == Shift { start: 540, end: 750 }
+  expect Shift.read(each("16:00-24:00", "16:00-00:00")) == Shift { start: 960, end: 1440 }
+  expect Shift.read(each("22:00-06:00", "22:00-06:00+1")) == Shift { start: 1320, end: 1800 }
+  expect Shift.read(each("02:30+1-06:00", "02:30+1-06:00+1")) == Shift { start: 1590, end: 1800 }
+  expect Shift.read("08:00-08:00+1") == Shift { start: 480, end: 1920 }
+}
+
+test "a shift that's empty or misspelled is refused" {
+  text = each("", "09:00", "09:00-09:00", "09:60-11:00", "09:00-24:01", "9-17", "09:0-10:00")
+  expect Shift.read(text) is none
+}
+
+expect Shift.read("23:00+1-01:00+1") is none
+
+test "a shift reads back" (shift: Shift) { expect Shift.read("{shift}") == shift }
+
+test "shifts may touch, but not overlap or go backward" {
+  expect hours("09:00-12:00 12:00-13:00").minutes() == 240
+  expect hours("22:00-02:00 02:30+1-06:00+1").minutes() == 450
+  expect read_hours("09:00-12:00 11:59-13:00") is none
+  expect read_hours("22:00-02:00 02:30-06:00") is none
+}
+
+test "a half day is half of the work, wherever noon is" {
+  expect halves_of("09:00-12:30 13:00-17:00") == "09:00-12:30 13:00-13:15 / 13:15-17:00"
+  expect halves_of("08:00-12:00 13:00-17:00") == "08:00-12:00 / 13:00-17:00"
+  expect halves_of("07:00-10:00") == "07:00-08:30 / 08:30-10:00"
+  expect halves_of("22:00-06:00") == "22:00-02:00+1 / 02:00+1-06:00+1"
+  expect halves_of("") == " / "
+}
+
+test "the first half gets the odd minute" {
+  expect halves_of("09:00-09:03") == "09:00-09:02 / 09:02-09:03"
+  expect halves_of("09:00-09:01") == "09:00-09:01 / "
+}
