@@ -24,6 +24,9 @@ pub fn date_of(day: Day) -> time.Date { time.Date.from_day_number(day) }
 // Returns 0 for a Monday, up to 6 for a Sunday. 1970-01-01 was a Thursday.
 pub fn weekday_index(day: Day) -> Int { (day + 3).floor_mod(7) }
 
+// Counts weeks that run from Monday to Sunday.
+pub fn week_number(day: Day) -> Int { (day + 3).floor_div(7) }
+
 // How much of one date a period takes.
 pub type Part = whole_day | first_half | second_half
 

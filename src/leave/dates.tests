@@ -1,4 +1,4 @@
-fn period(text: Str) -> Period { Period.read(text) else panic("that isn't a period") }
+import ./examples { period }
 
 test "a period counts its half days" {
   expect period("2027-03-01").half_days() == 2

@@ -1,9 +1,4 @@
-fn read_hours(text: Str) -> Hours? {
-  Hours.of(text.words().map(word => Shift.read(word) else panic("that isn't a shift")))
-}
-
-// Reads shifts that are separated by spaces.
-pub fn hours(text: Str) -> Hours { read_hours(text) else panic("those shifts are out of order") }
+import ./examples { hours, read_hours }
 
 fn halves_of(text: Str) -> Text {
   (first, second) = hours(text).halves()
