@@ -1,4 +1,5 @@
 import ./examples { calendar_of, day, full_timer, hours, night_worker, pattern, period, range }
+import ./model { SmallHalf, World, period_between }
 
 fn cost(calendar: Calendar, request: Str) -> Int { quote(calendar, period(request)).minutes }
 
@@ -51,4 +52,41 @@ test "a request is refused if any of it has no pattern or no leave year" {
   _ = cost(calendar, "2027-01-04..2028-03-31")
   request = each("2027-01-03:second..2027-01-05", "2028-03-31..2028-04-01:first", "9999-12-31")
   expect cost(calendar, request) fails OutsideCalendar { .. }
+}
+
+test "charges the very minutes that the model does" (world: World, a: SmallHalf, b: SmallHalf) {
+  request = period_between(a, b)
+  answer = quote(world.calendar(), request)
+  var by_year = Map<DateRange, Int>()
+  for date in -15..=14 {
+    found = answer.pieces.filter(piece => piece.day == date)
+    if 2 * date + 1 < request.first or request.last < 2 * date {
+      expect found.is_empty()
+      continue
+    }
+
+    [piece] = found else panic("a requested date has one piece")
+    taken = world.minutes_taken(request, date)
+    charged = piece.charged().shifts
+    expect charged.flat_map(shift => List.filled_by(shift.minutes(), i => shift.start + i)) == taken
+    expect (piece.status is :charged(_)) == (taken.size > 0)
+    expect piece.leave_year == world.year_around(date)
+    by_year.get_or_insert(piece.leave_year, 0) += taken.size
+  }
+
+  expect answer.minutes_by_year() == by_year
+  expect answer.minutes == by_year.values().sum()
+}
+
+test "splitting changes no leave year's total" (world: World, halves: [SmallHalf; 3]) {
+  [first, cut, last] = halves.sorted() else panic("there are three")
+  if cut == last { return }
+
+  calendar = world.calendar()
+  var totals = quote(calendar, Period { first, last: cut }).minutes_by_year()
+  for year, minutes in quote(calendar, Period { first: cut + 1, last }).minutes_by_year() {
+    totals.get_or_insert(year, 0) += minutes
+  }
+
+  expect totals == quote(calendar, Period { first, last }).minutes_by_year()
 }
