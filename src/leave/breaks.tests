@@ -1,0 +1,71 @@
+import ./examples { full_timer, night_worker, period, range }
+import ./model { SmallDay, SmallHalf, World, period_between }
+
+fn suggested(calendar: Calendar, dates: Str, hours: Size, blocked: [Str] = []) -> List<Text> {
+  search = Search {
+    period: period(dates),
+    budget: hours * 60,
+    blocked: blocked.map(text => range(text)),
+    count: 2,
+  }
+
+  suggest(calendar, search).map(found => "{found.period} {found.minutes / 60}h")
+}
+
+test "holidays and shutdowns stretch a budget" {
+  expect suggested(full_timer(), "2027-03-01..2028-01-31", 32)
+    == ["2027-12-18..2028-01-02 32h", "2027-03-20..2027-03-29 32h"]
+}
+
+test "what's left over buys half a day" {
+  expect suggested(full_timer(), "2027-03-22..2027-03-31", 7)
+    == ["2027-03-25:second..2027-03-29 4h", "2027-03-22:first 4h"]
+}
+
+test "a blocked date breaks a break, even on a day off" {
+  expect suggested(full_timer(), "2027-03-22..2027-03-31", 0, ["2027-03-27"])
+    == ["2027-03-28..2027-03-29 0h", "2027-03-26 0h"]
+}
+
+test "a night shift that runs into a blocked date isn't taken off" {
+  expect suggested(night_worker(), "2027-03-01..2027-03-07", 16, ["2027-03-05"])
+    == ["2027-03-01..2027-03-03 8h", "2027-03-06..2027-03-07 0h"]
+}
+
+expect suggested(full_timer(), "2027-03-01..2027-03-05", 3).is_empty()
+expect suggested(full_timer(), "2028-03-01..2028-04-01", 8) fails OutsideCalendar { .. }
+
+type SmallBudget = Int where 0 <= it <= 40
+
+test "the first break is the best that the model finds" (
+  world: World,
+  ends: (SmallHalf, SmallHalf),
+  budget: SmallBudget,
+  blocked: [SmallDay; 2],
+) {
+  searched = period_between(ends.0, ends.1)
+
+  // Each half day's cost, or none if it can't be taken.
+  costs = List.filled_by(searched.half_days(), at => {
+    half = searched.first + at
+    day = half.floor_div(2)
+    touched = [day] + world.minutes_worked(day).map(minute => day + minute / 1440)
+    taken = world.minutes_taken(Period { first: half, last: half }, day)
+    if blocked.any(date => touched.has(date)) { none } else { some(taken.size) }
+  })
+
+  var possible = List<(Period, Int)>()
+  for first in searched.first..=searched.last {
+    var cost = 0
+    for last in first..=searched.last {
+      cost += (costs[last - searched.first] else break)
+      if cost <= budget { possible.push((Period { first, last }, cost)) }
+    }
+  }
+
+  dates = blocked.map(date => DateRange { first: date, last: date })
+  found = suggest(world.calendar(), Search { period: searched, budget, blocked: dates })
+    .map(answer => (answer.period, answer.minutes))
+  expect found.all(answer => possible.has(answer))
+  expect found.first() == possible.min_by(((away, cost)) => (-away.half_days(), cost, away.first))
+}
