@@ -1,0 +1,59 @@
+// These run the real main on a simulated machine.
+
+import server/scenarios { CommandResult, run_command }
+
+const priya: Str = embed "../examples/priya.json"
+
+fn with_files(scene: fn()) {
+  scenarios.run(main, autostart: false, files: [("priya.json", priya), ("empty.json", "")], scene)
+}
+
+fn refused(exit_code: u8, message: Str) -> CommandResult {
+  CommandResult { exit_code, stderr: "leave: {message}\n" }
+}
+
+test "cost explains each date, and totals each leave year" with scenarios {
+  expected = """
+    Date            Part         Leave year   Cost  Why
+    Thu 2027-03-25  second half  2026-04-01  3h45m  would work 13:15-17:00
+    Fri 2027-03-26  whole day    2026-04-01   free  public holiday (Good Friday)
+    Sat 2027-03-27  whole day    2026-04-01   free  not working
+    Sun 2027-03-28  whole day    2026-04-01   free  not working
+    Mon 2027-03-29  whole day    2026-04-01   free  public holiday (Easter Monday)
+    Tue 2027-03-30  whole day    2026-04-01  7h30m  would work 09:00-12:30 13:00-17:00
+    Wed 2027-03-31  whole day    2026-04-01  4h00m  would work 09:00-13:00
+    Thu 2027-04-01  whole day    2027-04-01   free  not working
+    Fri 2027-04-02  whole day    2027-04-01   free  not working
+    Sat 2027-04-03  whole day    2027-04-01   free  not working
+    Sun 2027-04-04  whole day    2027-04-01   free  not working
+    Mon 2027-04-05  whole day    2027-04-01   free  not working
+    Tue 2027-04-06  whole day    2027-04-01   free  not working
+    Wed 2027-04-07  first half   2027-04-01  2h00m  would work 13:00-15:00
+
+    Leave year 2026-04-01..2027-03-31  15h15m
+    Leave year 2027-04-01..2028-03-31   2h00m
+    Total                              17h15m
+
+    """
+  with_files(() => {
+    expect run_command("cost priya.json 2027-03-25:second..2027-04-07:first")
+      == CommandResult { stdout: expected }
+    expect run_command("cost priya.json 2027-12-24").stdout.contains("free  shutdown (Winter)\n")
+  })
+}
+
+test "dates that the calendar doesn't cover exit with 1" with scenarios {
+  with_files(() => {
+    expect run_command("cost priya.json 2028-03-31..2028-04-01")
+      == refused(1, "the patterns and leave years only cover 2026-04-01..2028-03-31")
+  })
+}
+
+test "a bad file or period exits with 2" with scenarios {
+  with_files(() => {
+    expect run_command("cost x.json 2027-03-01") == refused(2, "x.json: no such file or folder")
+    expect run_command("cost empty.json 2027-03-01")
+      == refused(2, "empty.json: must be JSON, but is empty")
+    expect run_command("cost priya.json 2027-03-02..2027-03-01").exit_code == 2
+  })
+}
