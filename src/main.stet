@@ -3,8 +3,10 @@
 import cli
 import io
 import system
+import ./amounts { Amount }
+import ./leave/breaks
 import ./leave/calendars { Calendar }
-import ./leave/dates { Period }
+import ./leave/dates { DateRange, Period }
 import ./leave/office_files
 import ./leave/quotes
 import ./reports
@@ -13,8 +15,16 @@ import ./reports
 // either may name a half, as in 2027-03-23:second..2027-04-02:first.
 type Command =
   | cost(file: cli.File, period: Period)  // cut a request into charged and free pieces
+  | breaks(file: cli.File, period: Period, BreakOptions)  // suggest the longest breaks in a period
+
+data BreakOptions {
+  hours: Amount,            // the budget, as in 22.5 or 22:30
+  block: List<DateRange>,   // a date, or a range of them, to stay off
+  count: breaks.Count = 5,  // how many to suggest
+}
 
 Command is cli.Cli
+BreakOptions is cli.Cli { hours as "--hours HOURS", block as "--block DATES" }
 
 type BadFile { message: Text }
 
@@ -26,6 +36,10 @@ fn read_calendar(file: cli.File) -> Calendar fails BadFile {
 fn answer(command: Command) -> Text {
   match command {
     :cost(file, period) => reports.cost_report(quotes.quote(read_calendar(file), period))
+    :breaks(file, period, BreakOptions { hours, block, count }) => {
+      search = breaks.Search { period, budget: hours.minutes, blocked: block, count }
+      reports.breaks_report(hours, breaks.suggest(read_calendar(file), search))
+    }
   }
 }
 

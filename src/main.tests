@@ -42,18 +42,39 @@ test "cost explains each date, and totals each leave year" with scenarios {
   })
 }
 
+test "breaks lists the best, apart from what's blocked" with scenarios {
+  expected = """
+    22h30m buys any one of these breaks.
+
+    Days    Cost  Away        Period
+    17.0  20h00m  Fri to Sun  2027-12-24..2028-01-09
+    13.5  19h15m  Tue to Mon  2027-03-16:second..2027-03-29
+
+    """
+  search = "breaks priya.json 2027-01-06..2028-03-31 --hours 22.5"
+  with_files(() => {
+    expect run_command("{search} --block 2027-08-25 --block 2027-12-20..2027-12-23 --count 2")
+      == CommandResult { stdout: expected }
+    expect run_command(search).stdout.contains("23.5  19h30m  Mon to Wed  2027-12-13:second..")
+    expect run_command("breaks priya.json 2027-03-30 --hours 1")
+      == CommandResult { stdout: "1h00m buys no break in that period.\n" }
+  })
+}
+
 test "dates that the calendar doesn't cover exit with 1" with scenarios {
   with_files(() => {
-    expect run_command("cost priya.json 2028-03-31..2028-04-01")
+    expect run_command(each("cost", "breaks --hours 8") + " priya.json 2028-03-31..2028-04-01")
       == refused(1, "the patterns and leave years only cover 2026-04-01..2028-03-31")
   })
 }
 
-test "a bad file or period exits with 2" with scenarios {
+test "a bad file or argument exits with 2" with scenarios {
   with_files(() => {
     expect run_command("cost x.json 2027-03-01") == refused(2, "x.json: no such file or folder")
     expect run_command("cost empty.json 2027-03-01")
       == refused(2, "empty.json: must be JSON, but is empty")
     expect run_command("cost priya.json 2027-03-02..2027-03-01").exit_code == 2
+    expect run_command("breaks priya.json 2027-03-01 --hours -1").exit_code == 2
+    expect run_command("breaks priya.json 2027-03-01 --hours 8 --count 0").exit_code == 2
   })
 }

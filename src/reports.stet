@@ -13,7 +13,8 @@ table part_title(part: Part) -> Str {
   :second_half => "second half"
 }
 
-fn day_text(day: Day) -> Text { "{weekday_names[weekday_index(day)]} {date_of(day)}" }
+fn weekday_name(day: Day) -> Str { weekday_names[weekday_index(day)] }
+fn day_text(day: Day) -> Text { "{weekday_name(day)} {date_of(day)}" }
 fn amount_text(minutes: Int) -> Text { "{Amount { minutes }}" }
 
 fn piece_row(piece: Piece) -> List<Text> {
@@ -43,4 +44,24 @@ pub fn cost_report(quote: Quote) -> Text {
   unicode.format_table(rows, [:left, :left, :left, :right])
     + "\n"
     + unicode.format_table(totals, [:left, :right])
+}
+
+// The period is written as the cost command reads it.
+fn break_row(quote: Quote) -> List<Text> {
+  half_days = quote.period.half_days()
+  away = quote.period.dates()
+  [
+    "{half_days / 2}.{half_days % 2 * 5}",
+    amount_text(quote.minutes),
+    "{weekday_name(away.first)} to {weekday_name(away.last)}",
+    "{quote.period}",
+  ]
+}
+
+pub fn breaks_report(budget: Amount, found: [Quote]) -> Text {
+  if found.is_empty() { return "{budget} buys no break in that period.\n" }
+
+  var rows: List<List<Text>> = [["Days", "Cost", "Away", "Period"]]
+  for quote in found { rows.push(break_row(quote)) }
+  "{budget} buys any one of these breaks.\n\n" + unicode.format_table(rows, [:right, :right])
 }
