@@ -22,3 +22,15 @@ SPEC.md is silent on these. Each has the answer that the program gives today.
 4. A suggested break never costs more than my budget.
 5. A suggested break never uses a blocked date.
 6. No break that I could afford is longer than the first suggestion, or as long and cheaper.
+
+## Other rules
+- A request or a search is refused whole if any of its dates has no pattern or no leave year.
+- A file is refused if it has an unknown or repeated name, two patterns or leave years that start on
+  the same date, or shifts that overlap, even where a holiday would cancel one of them.
+- Holidays and shutdowns are whole dates. A date that is both is reported as a holiday.
+- Blocked dates are given with a search. They don't change what a request costs.
+- A break's length is counted in half days, and includes the free days around its leave, as far as
+  the ends of the period searched. It may cost nothing.
+- Suggestions don't overlap, and none could be made longer at either end. There are five by default.
+- One budget covers a whole break, even if the break is in two leave years.
+- A budget in decimal hours has up to six places, and is rounded down to a whole minute.
