@@ -123,13 +123,8 @@ proof fn slots_stand_for_half_days(
   if start <= away.first and away.last <= search.period.last {
     spent_is_price(calendar, search, slots, away.first - start)
     spent_is_price(calendar, search, slots, away.last + 1 - start)
-    range_list_join(start, away.first, away.last + 1)
     prove every day in day_of(away.first)..day_of(away.last) + 1 {
       slots[max(2 * day, away.first) - start].is_blocked == is_ruled_out(calendar, search, day)
-    }
-
-    prove every at in away.first - start..away.last + 1 - start {
-      slots[at].is_blocked == is_ruled_out(calendar, search, day_of(start + at))
     }
   }
 }

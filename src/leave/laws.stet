@@ -12,7 +12,6 @@ pub fn splitting_keeps_the_total(calendar: Calendar, before: Period, after: Peri
   claim result
 
   whole = Period { first: before.first, last: after.last }
-  proof range_list_join(before.first, after.first, after.last + 1)
   together: Int? = quote(calendar, whole).minutes catch _ { none }
   apart: Int? = (quote(calendar, before).minutes + quote(calendar, after).minutes) catch _ { none }
   together == apart

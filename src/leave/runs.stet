@@ -64,9 +64,9 @@ fn widest(slots: [Slot], budget: Size) -> List<Run> {
   var runs = List<Run>(), from = 0, cost = 0
   for to, slot in slots {
     invariant 0 <= from <= to and cost == cost_of(slots, from, to) and cost <= budget
-    invariant every at in from..to { not slots[at].is_blocked }
     invariant from == 0 or slots[from - 1].is_blocked or cost_of(slots, from - 1, to) > budget
-    invariant every run in runs { is_sound(slots, budget, run) }
+
+    // This is why nothing is missed: `from` only passes a run once a kept run contains it.
     invariant every a: Int, b: Int {
       if a < from and b <= to and can_buy(slots, budget, a, b) { is_inside(runs, a, b) }
     }

@@ -111,9 +111,6 @@ pub fn Hours.halves(self) -> (Hours, Hours) {
     invariant left >= 0 and length_of(first) + left == (@length() + 1) / 2
     invariant length_of(first) + length_of(second) == length_of(@shifts[..at])
     invariant left == 0 or second.is_empty()
-    invariant every minute: Int {
-      covers(@shifts[..at], minute) == (covers(first, minute) or covers(second, minute))
-    }
 
     cut = min(shift.start + left, shift.end)
     if shift.start < cut { first.push(Shift { start: shift.start, end: cut }) }
