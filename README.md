@@ -58,7 +58,8 @@ These hold for every calendar, in any call that returns:
   total is the sum of its pieces. It's refused only if a date has no pattern or no leave year.
 - A piece charges only minutes that the pattern in force has on that date, and none on a holiday or
   in a shutdown. The total is exactly the working minutes of the half days that were asked for.
-- No two shifts overlap, even across midnight, and the two halves of a date share no minute.
+- No minute is charged twice. Shifts that overlap, even across midnight, are refused when a calendar
+  is made, and the two halves of a date share no minute.
 - Splitting a request into two adjoining requests never changes the total.
 - A suggested break is inside the period searched, and never costs more than the budget. It has no
   blocked date, and no date whose work runs into one.
@@ -68,4 +69,4 @@ These hold for every calendar, in any call that returns:
 - Which week and weekday of a pattern a date falls on. It's compared, along with the charged
   minutes and the best break, with a minute-by-minute model on generated calendars.
 - The choice and order of the suggestions after the first, against trying every run.
-- Reading dates, hours and the office's file, and printing the reports.
+- Reading dates, hours and the office's file, accepting a sound calendar, and printing the reports.
