@@ -56,6 +56,8 @@ a short program to start from.
 These hold for every calendar, in any call that returns:
 - A request has one piece for each of its dates, in the leave year that has that date. Each year's
   total is the sum of its pieces. It's refused only if a date has no pattern or no leave year.
+- A date gets the hours of its own weekday, in the week that the latest pattern to have started has
+  reached, counting from the Monday of its week one.
 - A piece charges only minutes that the pattern in force has on that date, and none on a holiday or
   in a shutdown. The total is exactly the working minutes of the half days that were asked for.
 - No minute is charged twice. Shifts that overlap, even across midnight, are refused when a calendar
@@ -66,7 +68,5 @@ These hold for every calendar, in any call that returns:
 - No other such break is longer than the first suggestion, or as long and cheaper.
 
 ## What's only tested
-- Which week and weekday of a pattern a date falls on. It's compared, along with the charged
-  minutes and the best break, with a minute-by-minute model on generated calendars.
 - The choice and order of the suggestions after the first, against trying every run.
 - Reading dates, hours and the office's file, accepting a sound calendar, and printing the reports.

@@ -22,10 +22,17 @@ pub fn day_of(half: HalfDay) -> Day {
 pub fn date_of(day: Day) -> time.Date { time.Date.from_day_number(day) }
 
 // Returns 0 for a Monday, up to 6 for a Sunday. 1970-01-01 was a Thursday.
-pub fn weekday_index(day: Day) -> Int { (day + 3).floor_mod(7) }
+pub fn weekday_index(day: Day) -> Int {
+  claim result + 1 == date_of(day).weekday()
+
+  (day + 3).floor_mod(7)
+}
 
 // Counts weeks that run from Monday to Sunday.
 pub fn week_number(day: Day) -> Int { (day + 3).floor_div(7) }
+
+// The Monday on or before a date, by the standard library's calendar.
+pub spec fn monday_of(day: Day) -> Int { day + 1 - time.Date.from_day_number(day).weekday() }
 
 // How much of one date a period takes.
 pub type Part = whole_day | first_half | second_half

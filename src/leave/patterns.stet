@@ -2,7 +2,7 @@
 
 pub module
 
-import ./dates { Day, date_of, week_number, weekday_index }
+import ./dates { Day, date_of, monday_of, week_number, weekday_index }
 import ./shifts { Hours }
 
 // Monday comes first.
@@ -12,7 +12,16 @@ pub type Week = [Hours; 7]
 // a week that uses the first of `weeks`, so that someone can join a rota partway through its cycle.
 pub data Pattern { from: Day, week_one: Day, weeks: List<Week> } where weeks.size > 0
 
+// Lays the weeks end to end from the Monday of week one, and repeats them in both directions.
+// It's what `hours_on` is proved against, so it mustn't share that function's week arithmetic.
+pub spec fn Pattern.planned(self, day: Int) -> Hours {
+  days_into_cycle = (day - monday_of(@week_one)).floor_mod(7 * @weeks.size)
+  @weeks[days_into_cycle / 7][days_into_cycle % 7]
+}
+
 pub fn Pattern.hours_on(self, day: Day) -> read Hours {
+  claim result == @planned(day)
+
   week = (week_number(day) - week_number(@week_one)).floor_mod(@weeks.size)
   @weeks[week][weekday_index(day)]
 }
@@ -53,7 +62,7 @@ pub fn Rota.first_day(self) -> Day { @patterns[0].from }
 // The hours of the latest pattern to have started. There are none before the first.
 pub spec fn Rota.planned(self, day: Day) -> Hours {
   pattern = @patterns.last_where(pattern => pattern.from <= day) else return Hours.day_off()
-  pattern.hours_on(day)
+  pattern.planned(day)
 }
 
 pub fn Rota.hours_on(self, day: Day) -> read Hours {
@@ -62,4 +71,9 @@ pub fn Rota.hours_on(self, day: Day) -> read Hours {
 
   started = @patterns.partition_point(pattern => pattern.from <= day)
   @patterns[started - 1].hours_on(day)
+}
+
+// Nobody is charged a Monday's hours on a Tuesday.
+pub proof fn weekdays_keep_their_hours(pattern: Pattern, day: Day) {
+  claim any week in pattern.weeks { pattern.hours_on(day) == week[date_of(day).weekday() - 1] }
 }

@@ -25,6 +25,14 @@ test "week one may be before or after the pattern starts" {
   expect cycle.hours_on(day("2027-01-04")) == hours("02:00-03:00")
 }
 
+test "a cycle keeps its place across a 53-week year, and for centuries" {
+  cycle = three_mondays("2026-12-21")
+  expect cycle.hours_on(day("2027-01-04")) == hours("03:00-04:00")
+
+  // Four centuries are 20,871 weeks, which is a whole number of these cycles.
+  expect cycle.hours_on(day(each("0027-01-04", "9627-01-04"))) == hours("03:00-04:00")
+}
+
 test "a change applies from its date, in whatever order it's listed" {
   mornings = pattern("2027-01-04", ["08:00-12:00|08:00-12:00|08:00-12:00"])
   afternoons = pattern("2027-01-13", ["13:00-15:00|13:00-15:00|13:00-15:00"])
