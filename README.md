@@ -58,8 +58,10 @@ These hold for every calendar, in any call that returns:
   total is the sum of its pieces. It's refused only if a date has no pattern or no leave year.
 - A date gets the hours of its own weekday, in the week that the latest pattern to have started has
   reached, counting from the Monday of its week one.
-- A piece charges only minutes that the pattern in force has on that date, and none on a holiday or
-  in a shutdown. The total is exactly the working minutes of the half days that were asked for.
+- A piece charges exactly the minutes that the pattern in force has on that date, in the halves that
+  were asked for, and none on a holiday or in a shutdown. The first half is the earlier half of the
+  work, with any odd minute. The total is the sum of the pieces.
+- A free piece names the first holiday or shutdown that has its date, if there is one.
 - No minute is charged twice. Shifts that overlap, even across midnight, are refused when a calendar
   is made, and the two halves of a date share no minute.
 - Splitting a request into two adjoining requests never changes the total.

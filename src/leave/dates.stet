@@ -68,8 +68,12 @@ pub fn Period.half_days(self) -> Int { @last - @first + 1 }
 // The dates of which the period takes at least half.
 pub fn Period.dates(self) -> DateRange { DateRange { first: day_of(@first), last: day_of(@last) } }
 
+pub spec fn Period.has(self, half: Int) -> Bool { @first <= half <= @last }
+
 pub fn Period.part_of(self, day: Day) -> Part {
   require @dates().has(day)
+  claim (result is :whole_day | :first_half) == @has(2 * day)
+  claim (result is :whole_day | :second_half) == @has(2 * day + 1)
 
   if @first == second_half(day) {
     :second_half

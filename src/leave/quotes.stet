@@ -12,6 +12,8 @@ pub type Status = charged(Hours) | not_working | closed(Closure)
 pub data Piece { day: Day, part: Part, status: Status, leave_year: DateRange }
 
 pub fn Piece.charged(self) -> Hours {
+  claim if @status is :charged(hours) { result == hours } else { result.shifts.is_empty() }
+
   if @status is :charged(hours) { hours } else { Hours.day_off() }
 }
 
@@ -52,6 +54,34 @@ pub spec fn is_fair(calendar: Calendar, piece: Piece) -> Bool {
     and piece.leave_year.first <= piece.day <= piece.leave_year.last
 }
 
+// Whether the person would work this minute of a date, in a half day that the period takes off.
+pub spec fn is_taken(calendar: Calendar, period: Period, day: Day, minute: Int) -> Bool {
+  worked = calendar.would_work(day)
+  worked.has(minute) and period.has(if worked.is_early(minute) { 2 * day } else { 2 * day + 1 })
+}
+
+// The piece charges the very minutes that the period takes from its date.
+pub spec fn is_exact(calendar: Calendar, period: Period, piece: Piece) -> Bool {
+  from = max(period.first, 2 * piece.day)
+  to = min(period.last + 1, 2 * piece.day + 2)
+  piece.charged().length() == price(calendar, from, to) and every minute: Int {
+    piece.charged().has(minute) == is_taken(calendar, period, piece.day, minute)
+  }
+}
+
+// A piece is only called charged if it costs something, and a free one gives the true reason.
+pub spec fn is_explained(calendar: Calendar, piece: Piece) -> Bool {
+  first_closure = calendar.closures.first_where(closure => {
+    closure.dates.first <= piece.day <= closure.dates.last
+  })
+
+  match piece.status {
+    :charged(hours) => hours.shifts.size > 0
+    :closed(closure) => first_closure == closure
+    :not_working => first_closure is none
+  }
+}
+
 pub fn quote(calendar: Calendar, period: Period) -> Quote fails OutsideCalendar {
   spec first = day_of(period.first)
   spec last = day_of(period.last)
@@ -68,7 +98,11 @@ pub fn quote(calendar: Calendar, period: Period) -> Quote fails OutsideCalendar 
   }
 
   claim if succeeds {
-    every piece in result.pieces { is_fair(calendar, piece) }
+    every piece in result.pieces {
+      is_fair(calendar, piece)
+        and is_exact(calendar, period, piece)
+        and is_explained(calendar, piece)
+    }
   }
 
   claim if succeeds {
@@ -85,7 +119,7 @@ pub fn quote(calendar: Calendar, period: Period) -> Quote fails OutsideCalendar 
   for day in requested.first..requested.last + 1 {
     invariant minutes == price(calendar, period.first, min(2 * day, period.last + 1))
 
-    piece = piece_on(calendar, day, period.part_of(day))
+    piece = piece_on(calendar, period, day)
     minutes += piece.charged().minutes()
     pieces.push(piece)
   }
@@ -93,15 +127,14 @@ pub fn quote(calendar: Calendar, period: Period) -> Quote fails OutsideCalendar 
   Quote { period, pieces, minutes }
 }
 
-fn piece_on(calendar: Calendar, day: Day, part: Part) -> Piece {
-  require calendar.dates.has(day)
-  claim result.day == day and result.part == part and is_fair(calendar, result)
-  claim result.charged().length() == match part {
-    :whole_day => half_day_price(calendar, 2 * day) + half_day_price(calendar, 2 * day + 1)
-    :first_half => half_day_price(calendar, 2 * day)
-    :second_half => half_day_price(calendar, 2 * day + 1)
-  }
+fn piece_on(calendar: Calendar, period: Period, day: Day) -> Piece {
+  require calendar.dates.has(day), period.dates().has(day)
+  claim result.day == day and result.part == period.part_of(day)
+  claim is_fair(calendar, result)
+  claim is_exact(calendar, period, result)
+  claim is_explained(calendar, result)
 
+  part = period.part_of(day)
   hours = calendar.hours_on(day).during(part)
   status: Status = if not hours.shifts.is_empty() {
     :charged(hours)

@@ -57,7 +57,11 @@ pub type Hours { pub readonly shifts: List<Shift> }
     every earlier in 0..later { @shifts[earlier].end <= @shifts[later].start }
   }
 
-pub fn Hours.day_off() -> Hours { Hours { shifts: [] } }
+pub fn Hours.day_off() -> Hours {
+  claim result.shifts.is_empty()
+
+  Hours { shifts: [] }
+}
 
 // Returns none if a shift starts before the one ahead of it ends. They aren't sorted, because
 // 22:00-02:00 and then 02:30-06:00 is more likely a night with a missing +1 than an early start.
@@ -77,8 +81,17 @@ spec fn covers(shifts: [Shift], minute: Int) -> Bool {
 
 spec fn length_of(shifts: [Shift]) -> Int { shifts.sum(shift => shift.end - shift.start) }
 
+spec fn length_before(shifts: [Shift], minute: Int) -> Int {
+  shifts.sum(shift => max(min(minute, shift.end) - shift.start, 0))
+}
+
 pub spec fn Hours.has(self, minute: Int) -> Bool { covers(@shifts, minute) }
 pub spec fn Hours.length(self) -> Int { length_of(@shifts) }
+
+// A minute is in the first half if less than half of the work is done when it begins.
+pub spec fn Hours.is_early(self, minute: Int) -> Bool {
+  2 * length_before(@shifts, minute) < @length()
+}
 
 pub fn Hours.minutes(self) -> Int {
   claim result == @length() and result >= 0
@@ -99,7 +112,8 @@ pub fn Hours.minutes_in(self, part: Part) -> Int {
 pub fn Hours.halves(self) -> (Hours, Hours) {
   claim result.0.length() == (@length() + 1) / 2 and result.1.length() == @length() / 2
   claim every minute: Int {
-    @has(minute) == (result.0.has(minute) or result.1.has(minute))
+    result.0.has(minute) == (@has(minute) and @is_early(minute))
+      and result.1.has(minute) == (@has(minute) and not @is_early(minute))
   }
 
   claim every early in result.0.shifts {
@@ -111,6 +125,16 @@ pub fn Hours.halves(self) -> (Hours, Hours) {
     invariant left >= 0 and length_of(first) + left == (@length() + 1) / 2
     invariant length_of(first) + length_of(second) == length_of(@shifts[..at])
     invariant left == 0 or second.is_empty()
+    invariant every minute: Int {
+      covers(first, minute) == (covers(@shifts[..at], minute) and @is_early(minute))
+        and covers(second, minute) == (covers(@shifts[..at], minute) and not @is_early(minute))
+    }
+
+    prove every minute in shift.start..shift.end {
+      length_before(@shifts, minute) == length_of(@shifts[..at]) + minute - shift.start
+    } by {
+      work_done_by(self, at, minute)
+    }
 
     cut = min(shift.start + left, shift.end)
     if shift.start < cut { first.push(Shift { start: shift.start, end: cut }) }
@@ -119,6 +143,18 @@ pub fn Hours.halves(self) -> (Hours, Hours) {
   }
 
   (Hours { shifts: first }, Hours { shifts: second })
+}
+
+// Partway through a shift, the earlier shifts are all done and the later ones haven't begun.
+proof fn work_done_by(hours: Hours, at: Int, minute: Int) {
+  spec shifts = hours.shifts
+
+  require 0 <= at < shifts.size, shifts[at].start <= minute < shifts[at].end
+
+  claim length_before(shifts, minute) == length_of(shifts[..at]) + minute - shifts[at].start
+
+  prove length_before(shifts[..at], minute) == length_of(shifts[..at])
+  prove length_before(shifts[at + 1..], minute) == 0
 }
 
 pub fn Hours.during(self, part: Part) -> Hours {
