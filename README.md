@@ -67,6 +67,7 @@ These hold for every calendar, in any call that returns:
 - Splitting a request into two adjoining requests never changes the total.
 - A suggested break is inside the period searched, and never costs more than the budget. It has no
   blocked date, and no date whose work runs into one.
+- A suggestion has the very pieces and total that a request for its period would get.
 - No other such break is longer than the first suggestion, or as long and cheaper.
 
 ## What's only tested

@@ -49,10 +49,16 @@ pub fn suggest(calendar: Calendar, search: Search) -> List<Quote> fails OutsideC
     }
   }
 
+  // Each is just what asking for that period would give, piece for piece.
+  claim if succeeds {
+    every found in result { found == quote(calendar, found.period) }
+  }
+
   // What's charged is within the budget, and no piece is on a blocked date.
   claim if succeeds {
     every found in result {
-      found.pieces.sum(piece => piece.charged().length()) <= search.budget
+      found.pieces.size == day_of(found.period.last) - day_of(found.period.first) + 1
+        and found.pieces.sum(piece => piece.charged().length()) <= search.budget
         and every piece in found.pieces { not search.blocks(piece.day) }
     }
   }

@@ -22,6 +22,16 @@ test "what's left over buys half a day" {
     == ["2027-03-25:second..2027-03-29 4h", "2027-03-22:first 4h"]
 }
 
+test "a break says what each of its dates costs, and from which leave year" {
+  search = Search { period: period("2027-03-27..2027-04-01"), budget: 20 * 60, count: 1 }
+  [found] = suggest(full_timer(), search) else panic("one was asked for")
+  expect found.pieces.map(piece => piece.charged().minutes()) == [0, 0, 0, 480, 480, 240]
+  expect found.minutes_by_year() == Map.of_pairs([
+    (range("2026-04-01..2027-03-31"), 960),
+    (range("2027-04-01..2028-03-31"), 240),
+  ])
+}
+
 test "a blocked date breaks a break, even on a day off" {
   expect suggested(full_timer(), "2027-03-22..2027-03-31", 0, ["2027-03-27"])
     == ["2027-03-28..2027-03-29 0h", "2027-03-26 0h"]
@@ -64,8 +74,11 @@ test "the first break is the best that the model finds" (
   }
 
   dates = blocked.map(date => DateRange { first: date, last: date })
-  found = suggest(world.calendar(), Search { period: searched, budget, blocked: dates })
-    .map(answer => (answer.period, answer.minutes))
+  calendar = world.calendar()
+  answers = suggest(calendar, Search { period: searched, budget, blocked: dates })
+  for answer in answers { expect answer == quote(calendar, answer.period) }
+
+  found = answers.map(answer => (answer.period, answer.minutes))
   expect found.all(answer => possible.has(answer))
   expect found.first() == possible.min_by(((away, cost)) => (-away.half_days(), cost, away.first))
 }
