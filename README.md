@@ -31,7 +31,7 @@ Build it with `stet build -o tmp/leave`.
 
 A period is one date or two, with both ends included. `:first` or `:second` after a date means that
 half of its working time. Breaks come longest first, then cheapest, then earliest. It exits with 1
-for dates that the file doesn't cover, 2 for a bad file or argument, and 3 if output was lost.
+for dates that the file doesn't cover, 2 for a bad file or argument, and 3 if the report was lost.
 
 ## The office's file
 [examples/priya.json](examples/priya.json) has every field. Dates may be listed in any order.
@@ -69,6 +69,7 @@ These hold for every calendar, in any call that returns:
   blocked date, and no date whose work runs into one.
 - A suggestion has the very pieces and total that a request for its period would get.
 - No other such break is longer than the first suggestion, or as long and cheaper.
+- The command exits with 3 if writing its report fails.
 
 ## What's only tested
 - The choice and order of the suggestions after the first, against trying every run.

@@ -48,6 +48,9 @@ fn complain(exit_code: u8, message: Str) -> u8 {
 }
 
 fn main() -> u8 {
+  // A script can tell that a report didn't arrive.
+  claim if io.write_stdout failed _ { result == 3 }
+
   command = cli.read<Command>("leave") catch e { return cli.report(e) }
   report = answer(command) catch e {
     return match e {

@@ -1,6 +1,6 @@
 // These run the real main on a simulated machine.
 
-import server/scenarios { CommandResult, run_command }
+import server/scenarios { CommandResult, run_command, start_command, write_file }
 
 const priya: Str = embed "../examples/priya.json"
 
@@ -76,5 +76,26 @@ test "a bad file or argument exits with 2" with scenarios {
     expect run_command("cost priya.json 2027-03-02..2027-03-01").exit_code == 2
     expect run_command("breaks priya.json 2027-03-01 --hours -1").exit_code == 2
     expect run_command("breaks priya.json 2027-03-01 --hours 8 --count 0").exit_code == 2
+  })
+}
+
+test "output that's lost exits with 3" with scenarios {
+  with_files(() => {
+    command = start_command(each("cost", "breaks --hours 8") + " priya.json 2027-03-01")
+    command.close_output()
+    expect command.wait_for_exit(1s) == 3
+    expect command.stderr().starts_with("leave: output was lost: ")
+  })
+}
+
+test "a holiday or a shutdown needs no name" with scenarios {
+  with_files(() => {
+    write_file("unnamed.json", priya.replace(`, "name": "Christmas Day"`, "").replace("Winter", ""))
+    report = run_command("cost unnamed.json 2027-12-26..2027-12-28").stdout
+    expect report.lines()[1..4] == [
+      "Sun 2027-12-26  whole day  2027-04-01  free  shutdown",
+      "Mon 2027-12-27  whole day  2027-04-01  free  public holiday",
+      "Tue 2027-12-28  whole day  2027-04-01  free  public holiday (Boxing Day)",
+    ]
   })
 }
