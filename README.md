@@ -55,16 +55,16 @@ a short program to start from.
 ## What's proved
 These hold for every calendar, in any call that returns:
 - A request has one piece for each of its dates, in the leave year that has that date. Each year's
-  total is the sum of its pieces. It's refused only if a date has no pattern or no leave year.
+  total is the sum of its pieces, which is the working minutes of the request inside that year.
+  It's refused exactly when a date has no pattern or no leave year.
 - A date gets the hours of its own weekday, in the week that the latest pattern to have started has
   reached, counting from the Monday of its week one.
 - A piece charges exactly the minutes that the pattern in force has on that date, in the halves that
   were asked for, and none on a holiday or in a shutdown. The first half is the earlier half of the
   work, with any odd minute. The total is the sum of the pieces.
 - A free piece names the first holiday or shutdown that has its date, if there is one.
-- No minute is charged twice. Shifts that overlap, even across midnight, are refused when a calendar
-  is made, and the two halves of a date share no minute.
-- Splitting a request into two adjoining requests never changes the total.
+- No minute is charged twice, by one request or by two that share no half day, even across midnight.
+- Splitting a request into two adjoining requests never changes the total, or any leave year's.
 - A suggested break is inside the period searched, and never costs more than the budget. It has no
   blocked date, and no date whose work runs into one.
 - A suggestion has the very pieces and total that a request for its period would get.

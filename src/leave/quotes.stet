@@ -154,6 +154,10 @@ pub fn Quote.minutes_by_year(self) -> Map<DateRange, Int> {
       == @pieces.sum(piece => if piece.leave_year == year { piece.charged().length() } else { 0 })
   }
 
+  claim every year: DateRange {
+    result.has(year) == @pieces.any(piece => piece.leave_year == year)
+  }
+
   var totals = Map<DateRange, Int>()
   for piece in @pieces {
     totals.get_or_insert(piece.leave_year, 0) += piece.charged().minutes()
