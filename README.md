@@ -69,8 +69,10 @@ These hold for every calendar, in any call that returns:
   blocked date, and no date whose work runs into one.
 - A suggestion has the very pieces and total that a request for its period would get.
 - No other such break is longer than the first suggestion, or as long and cheaper.
+- Suggestions don't overlap, none could be made longer, and there are no more than were asked for.
+  They come longest first, then cheapest, then earliest. A break that couldn't be made longer is
+  only left out if it overlaps a better suggestion, or the list is full of better ones.
 - The command exits with 3 if writing its report fails.
 
 ## What's only tested
-- The choice and order of the suggestions after the first, against trying every run.
 - Reading dates, hours and the office's file, accepting a sound calendar, and printing the reports.

@@ -2,10 +2,12 @@
 
 pub module
 
+part proofs/breaks
+
 import ./calendars { Calendar }
 import ./dates { DateRange, Day, HalfDay, Period, day_of, first_half }
 import ./quotes { OutsideCalendar, Quote, check_covered, half_day_price, price, quote }
-import ./runs { Slot }
+import ./runs { Run, Slot }
 import ./shifts { minutes_per_day }
 
 pub type Count = Int where it >= 1
@@ -34,6 +36,58 @@ pub spec fn is_possible(calendar: Calendar, search: Search, away: Period) -> Boo
     and every day in day_of(away.first)..day_of(away.last) + 1 {
       not is_ruled_out(calendar, search, day)
     }
+}
+
+// It's possible, and couldn't be made longer at either end.
+pub spec fn is_full(calendar: Calendar, search: Search, away: Period) -> Bool {
+  is_possible(calendar, search, away) and every wider: Period {
+    if wider.first <= away.first and away.last <= wider.last and wider != away {
+      not is_possible(calendar, search, wider)
+    }
+  }
+}
+
+// Longer comes first, then cheaper, then earlier.
+pub spec fn is_no_worse(calendar: Calendar, away: Period, other: Period) -> Bool {
+  extra_length = (away.last - away.first) - (other.last - other.first)
+  saving = price(calendar, other.first, other.last + 1) - price(calendar, away.first, away.last + 1)
+  if extra_length != 0 { return extra_length > 0 }
+  if saving != 0 { saving > 0 } else { away.first <= other.first }
+}
+
+pub spec fn overlap(away: Period, other: Period) -> Bool {
+  away.first <= other.last and other.first <= away.last
+}
+
+// All that's promised of the suggestions: how many there are, which they are, and their order.
+pub spec fn are_best(calendar: Calendar, search: Search, chosen: [Period]) -> Bool {
+  opaque
+  chosen.size <= search.count
+    and every away in chosen { is_full(calendar, search, away) }
+    and are_apart_and_ranked(calendar, chosen)
+    and every other: Period {
+      if is_full(calendar, search, other) { accounts_for(calendar, search, chosen, other) }
+    }
+}
+
+pub spec fn are_apart_and_ranked(calendar: Calendar, chosen: [Period]) -> Bool {
+  every later in 0..chosen.size {
+    every earlier in 0..later {
+      not overlap(chosen[earlier], chosen[later])
+        and is_no_worse(calendar, chosen[earlier], chosen[later])
+    }
+  }
+}
+
+// A break is only left out if it overlaps a better one, or the list is full of better ones.
+pub spec fn accounts_for(
+  calendar: Calendar,
+  search: Search,
+  chosen: [Period],
+  other: Period,
+) -> Bool {
+  (any away in chosen { overlap(away, other) and is_no_worse(calendar, away, other) })
+    or (chosen.size == search.count and every away in chosen { is_no_worse(calendar, away, other) })
 }
 
 // Returns breaks that don't overlap, each of which could have the whole budget. The longest comes
@@ -73,7 +127,30 @@ pub fn suggest(calendar: Calendar, search: Search) -> List<Quote> fails OutsideC
     }
   }
 
+  claim if succeeds {
+    are_best(calendar, search, result.map(found => found.period))
+  }
+
   check_covered(calendar, search.period)
+  best_periods(calendar, search).map(away => quote(calendar, away))
+}
+
+fn best_periods(calendar: Calendar, search: Search) -> List<Period> {
+  require calendar.dates.has(day_of(search.period.first))
+  require calendar.dates.has(day_of(search.period.last))
+  claim every away in result { is_possible(calendar, search, away) }
+  claim every other: Period {
+    if is_possible(calendar, search, other) {
+      result.size > 0
+        and result[0].half_days() >= other.half_days()
+        and (result[0].half_days() > other.half_days()
+          or price(calendar, result[0].first, result[0].last + 1)
+            <= price(calendar, other.first, other.last + 1))
+    }
+  }
+
+  claim are_best(calendar, search, result)
+
   start = search.period.first
   slots = List.filled_by(search.period.half_days(), at => slot_for(calendar, search, start + at))
   prove every away: Period { slots_agree(calendar, search, slots, away) } by {
@@ -81,7 +158,9 @@ pub fn suggest(calendar: Calendar, search: Search) -> List<Quote> fails OutsideC
   }
 
   best = runs.longest(slots, search.budget, search.count)
-  best.map(run => quote(calendar, Period { first: start + run.from, last: start + run.to - 1 }))
+  periods = best.map(run => Period { first: start + run.from, last: start + run.to - 1 })
+  proof best_runs_are_best_breaks(calendar, search, slots, best, periods)
+  periods
 }
 
 fn slot_for(calendar: Calendar, search: Search, half: HalfDay) -> Slot {
@@ -96,49 +175,4 @@ fn slot_for(calendar: Calendar, search: Search, half: HalfDay) -> Slot {
     price: hours.minutes_in(if half == first_half(day) { :first_half } else { :second_half }),
     is_blocked: search.blocked.any(range => range.first <= last_day and day <= range.last),
   }
-}
-
-spec fn are_slots_for(calendar: Calendar, search: Search, slots: [Slot]) -> Bool {
-  slots.size == search.period.half_days()
-    and every half in search.period.first..search.period.last + 1 {
-      slot = slots[half - search.period.first]
-      slot.price == half_day_price(calendar, half)
-        and slot.is_blocked == is_ruled_out(calendar, search, day_of(half))
-    }
-}
-
-// A break is possible exactly when its slots can be bought, and then they cost the same.
-spec fn slots_agree(calendar: Calendar, search: Search, slots: [Slot], away: Period) -> Bool {
-  from = away.first - search.period.first
-  to = away.last + 1 - search.period.first
-  can_buy = runs.can_buy(slots, search.budget, from, to)
-  is_possible(calendar, search, away) == can_buy
-    and (not can_buy or runs.cost_of(slots, from, to) == price(calendar, away.first, away.last + 1))
-}
-
-proof fn slots_stand_for_half_days(
-  calendar: Calendar,
-  search: Search,
-  slots: [Slot],
-  away: Period,
-) {
-  require are_slots_for(calendar, search, slots)
-  claim slots_agree(calendar, search, slots, away)
-
-  start = search.period.first
-  if start <= away.first and away.last <= search.period.last {
-    spent_is_price(calendar, search, slots, away.first - start)
-    spent_is_price(calendar, search, slots, away.last + 1 - start)
-    prove every day in day_of(away.first)..day_of(away.last) + 1 {
-      slots[max(2 * day, away.first) - start].is_blocked == is_ruled_out(calendar, search, day)
-    }
-  }
-}
-
-proof fn spent_is_price(calendar: Calendar, search: Search, slots: [Slot], count: Int) {
-  require are_slots_for(calendar, search, slots), 0 <= count <= slots.size
-  claim runs.spent(slots, count)
-    == price(calendar, search.period.first, search.period.first + count)
-
-  if count > 0 { spent_is_price(calendar, search, slots, count - 1) }
 }
