@@ -26,7 +26,8 @@ SPEC.md is silent on these. Each has the answer that the program gives today.
 ## Other rules
 - A request or a search is refused whole if any of its dates has no pattern or no leave year.
 - A file is refused if it has an unknown or repeated name, two patterns or leave years that start on
-  the same date, or shifts that overlap, even where a holiday would cancel one of them.
+  the same date, or shifts that overlap, even where a holiday would cancel one of them or they're
+  outside the leave years.
 - Holidays and shutdowns are whole dates. A date that is both is reported as a holiday.
 - Blocked dates are given with a search. They don't change what a request costs.
 - A break's length is counted in half days, and includes the free days around its leave, as far as

@@ -3,7 +3,7 @@
 
 pub module
 
-import ./dates { DateRange, Day, date_of }
+import ./dates { DateRange, Day, date_of, last_possible_day }
 import ./patterns { Rota }
 import ./shifts { Hours, minutes_per_day }
 
@@ -47,9 +47,7 @@ pub type Calendar {
   claim @dates.first == max(@rota.first_day(), @boundaries[0])
   claim @dates.last == @boundaries[@boundaries.size - 1] - 1
   // No minute is worked on behalf of two dates, so none can be charged to both.
-  claim every day in @dates.first..@dates.last {
-    ends_before(@rota.planned(day), @rota.planned(day + 1))
-  }
+  claim is_clear(@rota, @rota.first_day(), last_possible_day)
 
 // The lists may be in any order. Where closures overlap, the first is the one that's reported.
 pub fn Calendar.new(
@@ -70,9 +68,7 @@ pub fn Calendar.new(
   first = max(rota.first_day(), boundaries[0])
   last = boundaries[boundaries.size - 1] - 1
   if first > last { fail :no_pattern_in_leave_years }
-  for day in first..last {
-    if runs_into(rota.hours_on(day), rota.hours_on(day + 1)) { fail :shifts_overlap(day) }
-  }
+  if find_overlap(rota) is some(day) { fail :shifts_overlap(day) }
 
   Calendar { rota, closures, boundaries, dates: DateRange { first, last } }
 }
@@ -80,6 +76,69 @@ pub fn Calendar.new(
 pub spec fn ends_before(today: Hours, tomorrow: Hours) -> Bool {
   every early in today.shifts {
     every late in tomorrow.shifts { early.end <= minutes_per_day + late.start }
+  }
+}
+
+// No date from `from` up to but not including `to` has work that runs into the next date's.
+pub spec fn is_clear(rota: Rota, from: Int, to: Int) -> Bool {
+  every day in from..to { ends_before(rota.planned(day), rota.planned(day + 1)) }
+}
+
+// Returns a date whose work runs into the next date's. Patterns repeat, so it's enough to look at
+// each change of pattern, and at one turn of each cycle.
+fn find_overlap(rota: Rota) -> Day? {
+  claim match result {
+    some(day) => rota.first_day() <= day < last_possible_day
+      and not ends_before(rota.planned(day), rota.planned(day + 1))
+    none => is_clear(rota, rota.first_day(), last_possible_day)
+  }
+
+  for at, pattern in rota.patterns {
+    invariant is_clear(rota, rota.first_day(), rota.patterns.get(at)?.from else last_possible_day)
+
+    until = rota.patterns.get(at + 1)?.from else last_possible_day
+    for day in pattern.from..min(pattern.from + 7 * pattern.weeks.size, until) {
+      invariant is_clear(rota, pattern.from, day)
+
+      if runs_into(rota.hours_on(day), rota.hours_on(day + 1)) { return day }
+    }
+
+    if pattern.from < until and runs_into(rota.hours_on(until - 1), rota.hours_on(until)) {
+      return until - 1
+    }
+
+    prove every day in pattern.from..until - 1 {
+      ends_before(rota.planned(day), rota.planned(day + 1))
+    } by {
+      one_turn_is_enough(rota, at, until, day)
+    }
+  }
+
+  none
+}
+
+proof fn one_turn_is_enough(rota: Rota, at: Int, until: Int, day: Day) {
+  spec pattern = rota.patterns[at]
+  spec turn = 7 * pattern.weeks.size
+
+  require 0 <= at < rota.patterns.size
+  require until == (rota.patterns.get(at + 1)?.from else last_possible_day),
+    pattern.from <= day < until - 1
+  require is_clear(rota, pattern.from, min(pattern.from + turn, until))
+
+  claim ends_before(rota.planned(day), rota.planned(day + 1))
+
+  decreases day - pattern.from
+
+  if day >= pattern.from + turn {
+    one_turn_is_enough(rota, at, until, day - turn)
+    prove rota.planned(day) == rota.planned(day - turn) by {
+      patterns.a_rota_repeats(rota, at, day)
+    }
+
+    prove rota.planned(day + 1) == rota.planned(day + 1 - turn) by {
+      patterns.a_rota_repeats(rota, at, day + 1)
+    }
   }
 }
 

@@ -43,3 +43,22 @@ test "a night shift can't overlap the next pattern" {
     20_829
   )
 }
+
+test "shifts can't overlap outside the leave years either" {
+  sound = pattern("2026-04-01", ["||||22:00-06:00"])
+  clashing = ["", "22:00-06:00|05:00-09:00"]
+  expect calendar_of([pattern("2026-01-05", clashing), sound]) fails :shifts_overlap(20_465)
+  expect calendar_of([sound, pattern("2029-01-01", clashing)]) fails :shifts_overlap(21_557)
+
+  // The last night of the last leave year runs into the pattern that follows it.
+  expect calendar_of([sound, pattern("2028-04-01", ["|||||05:00-09:00"])]) fails :shifts_overlap(
+    21_274
+  )
+}
+
+test "a pattern may start on the last date that there is" {
+  _ = calendar_of([
+    pattern("2027-01-04", ["22:00-06:00"]),
+    pattern(each("9999-12-30", "9999-12-31"), ["22:00-06:00"]),
+  ])
+}

@@ -7,6 +7,9 @@ import time
 // A date, as the number of days since 1970-01-01. `Date.day_number()` gives one.
 pub type Day = time.DayNumber
 
+// 9999-12-31.
+pub const last_possible_day: Day = 2_932_896
+
 // Day d has the half days 2d and 2d + 1.
 pub type HalfDay = Int where -1_439_056 <= it <= 5_865_793
 

@@ -48,3 +48,5 @@ test "a range of dates reads back" (given: DateRange) { expect DateRange.read("{
 test "weekdays agree with the calendar" (day: Day) {
   expect weekday_index(day) + 1 == date_of(day).weekday()
 }
+
+expect Day.of(last_possible_day + 1) is none

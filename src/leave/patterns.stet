@@ -77,3 +77,18 @@ pub fn Rota.hours_on(self, day: Day) -> read Hours {
 pub proof fn weekdays_keep_their_hours(pattern: Pattern, day: Day) {
   claim any week in pattern.weeks { pattern.hours_on(day) == week[date_of(day).weekday() - 1] }
 }
+
+// While one pattern is in force, a date has the same hours as the date one cycle before it.
+pub proof fn a_rota_repeats(rota: Rota, at: Int, day: Day) {
+  spec pattern = rota.patterns[at]
+  spec earlier = day - 7 * pattern.weeks.size
+
+  require 0 <= at < rota.patterns.size, pattern.from <= earlier
+  require at + 1 == rota.patterns.size or day < rota.patterns[at + 1].from
+
+  claim rota.planned(day) == rota.planned(earlier)
+
+  prove rota.planned(day) == pattern.planned(day)
+  prove rota.planned(earlier) == pattern.planned(earlier)
+  prove pattern.planned(day) == pattern.planned(earlier)
+}
