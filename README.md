@@ -54,6 +54,8 @@ a short program to start from.
 
 ## What's proved
 These hold for every calendar, in any call that returns:
+- A calendar is accepted exactly when it's sound: no shifts overlap, even across midnight, no two
+  patterns or leave years start together, and some date has both a pattern and a leave year.
 - A request has one piece for each of its dates, in the leave year that has that date. Each year's
   total is the sum of its pieces, which is the working minutes of the request inside that year.
   It's refused exactly when a date has no pattern or no leave year.
@@ -75,4 +77,4 @@ These hold for every calendar, in any call that returns:
 - The command exits with 3 if writing its report fails.
 
 ## What's only tested
-- Reading dates, hours and the office's file, accepting a sound calendar, and printing the reports.
+- Reading dates, hours and the office's file, and printing the reports.

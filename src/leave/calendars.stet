@@ -57,6 +57,11 @@ pub fn Calendar.new(
 ) -> Calendar fails CalendarError {
   claim if succeeds { result.rota == old rota and result.closures == old closures }
   claim if succeeds { is_permutation(result.boundaries, year_boundaries) }
+  claim succeeds
+    == (year_boundaries.size >= 2
+      and every boundary in year_boundaries { year_boundaries.count_of(boundary) == 1 }
+      and any boundary in year_boundaries { (old rota).first_day() < boundary }
+      and is_clear(old rota, (old rota).first_day(), last_possible_day))
 
   boundaries = year_boundaries.sorted()
   if boundaries.size < 2 { fail :too_few_boundaries }

@@ -47,6 +47,9 @@ pub type Rota { pub readonly patterns: List<Pattern> }
 // The patterns may come in any order.
 pub fn Rota.new(patterns: [Pattern]) -> Rota fails RotaError {
   claim if succeeds { is_permutation(result.patterns, patterns) }
+  claim succeeds
+    == (patterns.size > 0
+      and every pattern in patterns { patterns.count(other => other.from == pattern.from) == 1 })
 
   if patterns.is_empty() { fail :no_pattern }
   sorted = patterns.sorted_by(pattern => pattern.from)

@@ -67,6 +67,7 @@ pub fn Hours.day_off() -> Hours {
 // 22:00-02:00 and then 02:30-06:00 is more likely a night with a missing +1 than an early start.
 pub fn Hours.of(shifts: [Shift]) -> Hours? {
   claim if result is some(hours) { hours.shifts == shifts }
+  claim (result is none) == any at in 1..shifts.size { shifts[at].start < shifts[at - 1].end }
 
   for later in 1..shifts.size {
     if shifts[later].start < shifts[later - 1].end { return none }
