@@ -1,4 +1,6 @@
+import ./dates { date_of }
 import ./examples { day, hours, range }
+import ./model { SmallDay, World }
 
 const priya: Str = embed "../../examples/priya.json"
 
@@ -30,6 +32,76 @@ test "each weekday's name means that weekday" {
     expect calendar.hours_on(day("2027-01-04") + other).minutes()
       == if other == at { 60 } else { 0 }
   }
+}
+
+fn list_text(items: [Text]) -> Text { "[" + items.join(", ") + "]" }
+
+fn pattern_text(pattern: Pattern) -> Text {
+  weeks = pattern.weeks.map(week => {
+    days = List.filled_by(7, at => {
+      name = ["mon", "tue", "wed", "thu", "fri", "sat", "sun"][at]
+      "\"{name}\": " + list_text(week[at].shifts.map(shift => "\"{shift}\""))
+    })
+
+    "\{{days.join(", ")}}"
+  })
+
+  week_one = if pattern.week_one == pattern.from {
+    ""
+  } else {
+    "\"week_one\": \"{date_of(pattern.week_one)}\", "
+  }
+
+  "\{\"from\": \"{date_of(pattern.from)}\", {week_one}\"weeks\": {list_text(weeks)}}"
+}
+
+test "all that's written in a file reaches the calendar" (world: World, holidays: List<SmallDay>) {
+  given = world.calendar()
+  source = `{"leave_year_boundaries": `
+    + list_text(given.boundaries.reversed().map(first => "\"{date_of(first)}\""))
+    + `, "patterns": `
+    + list_text(given.rota.patterns.reversed().map(pattern_text))
+    + `, "shutdowns": `
+    + list_text(given.closures.map(closure => "\{\"dates\": \"{closure.dates}\"}"))
+    + `, "holidays": `
+    + list_text(holidays.map(date => "\{\"date\": \"{date_of(date)}\", \"name\": \"Day {date}\"}"))
+    + "}"
+  closures = holidays.map(date => Closure {
+    kind: :holiday,
+    dates: DateRange { first: date, last: date },
+    name: "Day {date}",
+  })
+
+  calendar = read_calendar(source)
+  expect calendar.rota == given.rota
+  expect calendar.boundaries == given.boundaries
+  expect calendar.closures == closures + given.closures
+}
+
+test "week one is the week that a pattern starts in, even on a Sunday" {
+  source = `{"leave_year_boundaries": ["2027-01-01", "2028-01-01"], "patterns": [`
+    + `{"from": "2027-01-10", "weeks": [{"sun": ["09:00-10:00"]}, {"mon": ["11:00-12:00"]}, {}]}]}`
+  calendar = read_calendar(source)
+  expect calendar.hours_on(day("2027-01-10")) == hours("09:00-10:00")
+  expect calendar.hours_on(day("2027-01-11")) == hours("11:00-12:00")
+}
+
+fn refusal_of(boundaries: Str, patterns: Str) -> Text {
+  source = "\{\"leave_year_boundaries\": [{boundaries}], \"patterns\": [{patterns}]}"
+  _ = read_calendar(source) catch e { return "{e}" }
+  "accepted"
+}
+
+test "a file that covers no date is refused, with what it lacks" {
+  year = `"2027-01-01", "2028-01-01"`
+  starts_late = `{"from": "2028-01-01", "weeks": [{}]}`
+  expect refusal_of(year, "") == "there is no working pattern"
+  expect refusal_of(year, `{"from": "2027-01-01", "weeks": []}`)
+    == `"patterns[0].weeks": needs at least one week`
+  expect refusal_of(year, starts_late)
+    == "no working pattern starts before the last leave year ends"
+  expect refusal_of(`"2029-01-01"`, starts_late)
+    == "a leave year needs two boundaries: its own start and the next year's"
 }
 
 test "a mistake is refused, with where it is" {

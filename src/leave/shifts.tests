@@ -18,7 +18,7 @@ test "a shift that's empty or misspelled is refused" {
   expect Shift.read(text) is none
 }
 
-expect Shift.read("23:00+1-01:00+1") is none
+expect Shift.read(each("23:00+1-01:00+1", "009:00-10:00")) is none
 
 test "a shift reads back" (shift: Shift) { expect Shift.read("{shift}") == shift }
 
