@@ -39,4 +39,6 @@ expect Amount.read("7.999") == Amount { minutes: 479 }
 expect Amount.read(each("", "-0.001", "7:5", "7:60", "30m", "1e99", "9999999999999999999:00"))
   is none
 
+expect Amount.read(each("7.4999999", "7:005")) is none
+
 test "an amount reads back" (amount: Amount) { expect Amount.read("{amount}") == amount }

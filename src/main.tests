@@ -61,6 +61,44 @@ test "breaks lists the best, apart from what's blocked" with scenarios {
   })
 }
 
+// The last column of each row of a report of breaks.
+fn periods_suggested(arguments: Str) -> List<Text> {
+  result = run_command("breaks priya.json {arguments}")
+  expect result.exit_code == 0
+  result.stdout.lines()
+    .filter(line => line.contains(" to "))
+    .map(line => Text(line.cut_last(' ').1 else panic("a row has columns")))
+}
+
+test "a budget is kept to the minute" with scenarios {
+  with_files(() => {
+    // That date's work is 7h30m.
+    halves: List<Text> = ["2027-03-30:first", "2027-03-30:second"]
+    expect periods_suggested("2027-03-30 --hours 7:30") == ["2027-03-30"]
+    for hours in ["7:29", "7.499999", "3:45"] {
+      expect periods_suggested("2027-03-30 --hours {hours}") == halves
+    }
+
+    expect periods_suggested("2027-03-30 --hours 3:44").is_empty()
+  })
+}
+
+test "every --block is kept to" with scenarios {
+  with_files(() => {
+    // All of Easter is free, so only the blocked dates divide it.
+    expect periods_suggested(
+      "2027-03-26..2027-03-29 --hours 0 --block 2027-03-28 --block 2027-03-26"
+    ) == ["2027-03-27", "2027-03-29"]
+  })
+}
+
+test "five breaks are listed, unless --count says otherwise" with scenarios {
+  with_files(() => {
+    expect periods_suggested("2027-03-01..2027-05-31 --hours 0").size == 5
+    expect periods_suggested("2027-03-01..2027-05-31 --hours 0 --count 7").size == 7
+  })
+}
+
 test "dates that the calendar doesn't cover exit with 1" with scenarios {
   with_files(() => {
     expect run_command(each("cost", "breaks --hours 8") + " priya.json 2028-03-31..2028-04-01")
@@ -97,5 +135,14 @@ test "a holiday or a shutdown needs no name" with scenarios {
       "Mon 2027-12-27  whole day  2027-04-01  free  public holiday",
       "Tue 2027-12-28  whole day  2027-04-01  free  public holiday (Boxing Day)",
     ]
+  })
+}
+
+test "a name can't add a line to the report" with scenarios {
+  with_files(() => {
+    write_file("forged.json", priya.replace("Good Friday", `Good\nTotal 9h00m`))
+    report = run_command("cost forged.json 2027-03-26").stdout
+    expect report.lines().filter(line => line.starts_with("Total"))
+      == ["Total                              0h00m"]
   })
 }

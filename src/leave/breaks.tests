@@ -45,6 +45,9 @@ test "a night shift that runs into a blocked date isn't taken off" {
 expect suggested(full_timer(), "2027-03-01..2027-03-05", 3).is_empty()
 expect suggested(full_timer(), "2028-03-01..2028-04-01", 8) fails OutsideCalendar { .. }
 
+expect suggest(full_timer(), Search { period: period("2027-01-01..2027-12-31"), budget: 0 }).size
+  == 5
+
 type SmallBudget = Int where 0 <= it <= 40
 
 test "the first break is the best that the model finds" (
