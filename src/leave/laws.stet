@@ -114,7 +114,5 @@ proof fn pieces_add_up_by_year(
 
   if pieces.last() is some(last) {
     pieces_add_up_by_year(calendar, period, year, pieces[..pieces.size - 1])
-    prove (last.leave_year == year)
-      == (calendar.is_leave_year(year) and year.first <= last.day <= year.last)
   }
 }

@@ -91,7 +91,5 @@ pub proof fn a_rota_repeats(rota: Rota, at: Int, day: Day) {
 
   claim rota.planned(day) == rota.planned(earlier)
 
-  prove rota.planned(day) == pattern.planned(day)
-  prove rota.planned(earlier) == pattern.planned(earlier)
   prove pattern.planned(day) == pattern.planned(earlier)
 }

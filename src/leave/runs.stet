@@ -106,7 +106,6 @@ pub fn longest(slots: [Slot], budget: Size, count: Int) -> List<Run> {
   for at, run in ranked {
     invariant if at == 0 { chosen.is_empty() } else { chosen.size > 0 and chosen[0] == ranked[0] }
     invariant chosen.size <= count and are_apart_and_ranked(chosen)
-    invariant every kept in chosen { ranked[..at].has(kept) }
     invariant every kept in chosen {
       every next in ranked[at..] { is_no_worse(kept, next.from, next.to, next.cost) }
     }
@@ -138,8 +137,6 @@ fn widest(slots: [Slot], budget: Size) -> List<Run> {
   var runs = List<Run>(), from = 0, cost = 0
   for to, slot in slots {
     invariant 0 <= from <= to and cost == cost_of(slots, from, to) and cost <= budget
-    invariant every run in runs { is_sound(slots, budget, run) }
-    invariant every run in runs { is_hemmed_in(slots, budget, run.from, run.to) }
     invariant from == 0 or slots[from - 1].is_blocked or cost_of(slots, from - 1, to) > budget
 
     // This is why nothing is missed: `from` only passes a run once a kept run contains it.
@@ -172,7 +169,4 @@ pub proof fn only_itself_contains_a_full_run(
   require can_buy(slots, budget, outer_from, outer_to), outer_from <= from, to <= outer_to
   require is_full(slots, budget, from, to)
   claim outer_from == from and outer_to == to
-
-  if outer_from < from { prove cost_of(slots, from - 1, to) <= budget }
-  if to < outer_to { prove cost_of(slots, from, to + 1) <= budget }
 }

@@ -131,10 +131,9 @@ pub fn Hours.halves(self) -> (Hours, Hours) {
         and covers(second, minute) == (covers(@shifts[..at], minute) and not @is_early(minute))
     }
 
+    // Partway through a shift, the earlier shifts are all done and the later ones haven't begun.
     prove every minute in shift.start..shift.end {
       length_before(@shifts, minute) == length_of(@shifts[..at]) + minute - shift.start
-    } by {
-      work_done_by(self, at, minute)
     }
 
     cut = min(shift.start + left, shift.end)
@@ -144,18 +143,6 @@ pub fn Hours.halves(self) -> (Hours, Hours) {
   }
 
   (Hours { shifts: first }, Hours { shifts: second })
-}
-
-// Partway through a shift, the earlier shifts are all done and the later ones haven't begun.
-proof fn work_done_by(hours: Hours, at: Int, minute: Int) {
-  spec shifts = hours.shifts
-
-  require 0 <= at < shifts.size, shifts[at].start <= minute < shifts[at].end
-
-  claim length_before(shifts, minute) == length_of(shifts[..at]) + minute - shifts[at].start
-
-  prove length_before(shifts[..at], minute) == length_of(shifts[..at])
-  prove length_before(shifts[at + 1..], minute) == 0
 }
 
 pub fn Hours.during(self, part: Part) -> Hours {

@@ -31,20 +31,10 @@ proof fn slots_stand_for_half_days(
 
   start = search.period.first
   if start <= away.first and away.last <= search.period.last {
-    spent_is_price(calendar, search, slots, away.first - start)
-    spent_is_price(calendar, search, slots, away.last + 1 - start)
     prove every day in day_of(away.first)..day_of(away.last) + 1 {
       slots[max(2 * day, away.first) - start].is_blocked == is_ruled_out(calendar, search, day)
     }
   }
-}
-
-proof fn spent_is_price(calendar: Calendar, search: Search, slots: [Slot], count: Int) {
-  require are_slots_for(calendar, search, slots), 0 <= count <= slots.size
-  claim runs.spent(slots, count)
-    == price(calendar, search.period.first, search.period.first + count)
-
-  if count > 0 { spent_is_price(calendar, search, slots, count - 1) }
 }
 
 proof fn full_breaks_are_full_runs(
@@ -116,19 +106,13 @@ proof fn best_runs_are_best_breaks(
     full_breaks_are_full_runs(calendar, search, slots, away)
   }
 
-  prove are_apart_and_ranked(calendar, periods)
   prove every other: Period {
     if is_full(calendar, search, other) { accounts_for(calendar, search, periods, other) }
   } by {
     slots_stand_for_half_days(calendar, search, slots, other)
-    full_breaks_are_full_runs(calendar, search, slots, other)
     spec from = other.first - start
     spec to = other.last + 1 - start
     spec cost = runs.cost_of(slots, from, to)
     prove runs.accounts_for(best, search.count, from, to, cost)
-    prove every at, run in best {
-      runs.is_no_worse(run, from, to, cost) == is_no_worse(calendar, periods[at], other)
-        and (run.from < to and from < run.to) == overlap(periods[at], other)
-    }
   }
 }
