@@ -60,7 +60,13 @@ pub fn Rota.new(patterns: [Pattern]) -> Rota fails RotaError {
   Rota { patterns: sorted }
 }
 
-pub fn Rota.first_day(self) -> Day { @patterns[0].from }
+pub fn Rota.first_day(self) -> Day {
+  claim every day: Day {
+    (result <= day) == any pattern in @patterns { pattern.from <= day }
+  }
+
+  @patterns[0].from
+}
 
 // The hours of the latest pattern to have started. There are none before the first.
 pub spec fn Rota.planned(self, day: Day) -> Hours {
