@@ -53,28 +53,47 @@ a short program to start from.
 - `breaks.suggest` returns a quote for each break.
 
 ## What's proved
-These hold for every calendar, in any call that returns:
-- A calendar is accepted exactly when it's sound: no shifts overlap, even across midnight, no two
-  patterns or leave years start together, and some date has both a pattern and a leave year.
-- A request has one piece for each of its dates, in the leave year that has that date. Each year's
-  total is the sum of its pieces, which is the working minutes of the request inside that year.
-  It's refused exactly when a date has no pattern or no leave year.
+These hold for every calendar, in any call that returns.
+
+**Calendars**
+- One is accepted exactly when each date's shifts are in order, no shifts overlap, even across
+  midnight, no two patterns or leave years start together, and some date has both a pattern and a
+  leave year.
 - A date gets the hours of its own weekday, in the week that the latest pattern to have started has
   reached, counting from the Monday of its week one.
+
+**Requests**
+- A request is refused exactly when one of its dates has no pattern or no leave year. Otherwise it
+  has one piece for each date, in the leave year that has that date.
 - A piece charges exactly the minutes that the pattern in force has on that date, in the halves that
   were asked for, and none on a holiday or in a shutdown. The first half is the earlier half of the
-  work, with any odd minute. The total is the sum of the pieces.
-- A free piece names the first holiday or shutdown that has its date, if there is one.
+  work, with any odd minute.
+- A free piece names the first of the calendar's closures that has its date, if there is one.
+- The total is the sum of the pieces. Each leave year pays for just the part that's inside it.
 - No minute is charged twice, by one request or by two that share no half day, even across midnight.
 - Splitting a request into two adjoining requests never changes the total, or any leave year's.
+
+**Breaks**
 - A suggested break is inside the period searched, and never costs more than the budget. It has no
   blocked date, and no date whose work runs into one.
-- A suggestion has the very pieces and total that a request for its period would get.
 - No other such break is longer than the first suggestion, or as long and cheaper.
+- A suggestion has the very pieces and total that a request for its period would get.
 - Suggestions don't overlap, none could be made longer, and there are no more than were asked for.
   They come longest first, then cheapest, then earliest. A break that couldn't be made longer is
   only left out if it overlaps a better suggestion, or the list is full of better ones.
-- The command exits with 3 if writing its report fails.
+
+**The command** exits with 3 if writing its report fails.
 
 ## What's only tested
-- Reading dates, hours and the office's file, and printing the reports.
+The proofs start from values, such as a `Pattern`, a `Period` and a `Search`, and stop at a `Quote`.
+What comes before and after is tested:
+- Reading dates, shifts and hours, and rounding a budget down.
+- Reading the office's file, including which week is week one by default, and that holidays come
+  ahead of shutdowns. Generated calendars are written out and read back.
+- That the command passes on its period, budget, blocked dates and count.
+- The printed reports, the order of their leave years, the reason given for a refusal, and the other
+  exit codes.
+- That nothing panics. Indexes and arithmetic that aren't proved safe are checked at run time.
+
+The claims could misstate a rule, so charges and the best break are also compared with a separate
+minute-by-minute model, on generated calendars.
