@@ -20,6 +20,11 @@ test "a shift that's empty or misspelled is refused" {
 
 expect Shift.read(each("23:00+1-01:00+1", "009:00-10:00")) is none
 
+test "an end that's marked +1 isn't moved to the date after that" {
+  expect Shift.read("06:00+1-00:00+1") is none
+  expect Shift.read("06:00+1-24:00+1") == Shift { start: 1800, end: 2880 }
+}
+
 test "a shift reads back" (shift: Shift) { expect Shift.read("{shift}") == shift }
 
 test "shifts may touch, but not overlap or go backward" {
