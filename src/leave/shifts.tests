@@ -25,6 +25,28 @@ test "an end that's marked +1 isn't moved to the date after that" {
   expect Shift.read("06:00+1-24:00+1") == Shift { start: 1800, end: 2880 }
 }
 
+// Every half hour of both dates, and the minute that each stands for. Midnight has two spellings.
+fn written_times() -> List<(Text, Int)> {
+  one_date =
+    List.filled_by(49, at => ("{(at / 2).zero_pad(2)}:{(at % 2 * 30).zero_pad(2)}", at * 30))
+  one_date + one_date.map(((text, minute)) => ("{text}+1", minute + 24 * 60))
+}
+
+test "a shift has the times that were written, or is refused" {
+  times = written_times()
+  for (from, start) in times {
+    for (to, end) in times {
+      // Only a mark that was left off can be supplied.
+      meant = if end < start and not to.ends_with("+1") { end + 24 * 60 } else { end }
+      if start < meant {
+        expect Shift.read("{from}-{to}") == Shift { start, end: meant }
+      } else {
+        expect Shift.read("{from}-{to}") is none
+      }
+    }
+  }
+}
+
 test "a shift reads back" (shift: Shift) { expect Shift.read("{shift}") == shift }
 
 test "shifts may touch, but not overlap or go backward" {
