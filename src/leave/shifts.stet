@@ -28,10 +28,11 @@ pub Shift is FromText {
   misfit = "must be two different times, as in 09:00-12:30 or 22:00-06:00"
 
   fn read(text: Str) -> Shift? {
-    (from, to) = text.cut('-')
+    (from, some(to)) = text.cut('-') else return none
     start = try read_clock(from)
-    written_end = try read_clock(try to)
-    end = try ClockTime.of(written_end + if written_end < start { minutes_per_day } else { 0 })
+    written_end = try read_clock(to)
+    is_mark_left_off = written_end < start and not to.ends_with("+1")
+    end = try ClockTime.of(written_end + if is_mark_left_off { minutes_per_day } else { 0 })
     if start < end { Shift { start, end } } else { none }
   }
 }
