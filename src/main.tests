@@ -126,6 +126,27 @@ test "output that's lost exits with 3" with scenarios {
   })
 }
 
+test "help is printed for the command that was named" with scenarios {
+  expected = """
+    usage: leave cost FILE PERIOD
+    cut a request into charged and free pieces
+      -h, --help
+
+    """
+  with_files(() => {
+    expect run_command("cost --help") == CommandResult { stdout: expected }
+  })
+}
+
+test "help that's lost exits with 3" with scenarios {
+  with_files(() => {
+    command = start_command(each("--help", "breaks -h"))
+    command.close_output()
+    expect command.wait_for_exit(1s) == 3
+    expect command.stderr().starts_with("leave: output was lost: ")
+  })
+}
+
 test "a holiday or a shutdown needs no name" with scenarios {
   with_files(() => {
     write_file("unnamed.json", priya.replace(`, "name": "Christmas Day"`, "").replace("Winter", ""))
