@@ -48,8 +48,10 @@ fn complain(exit_code: u8, message: Str) -> u8 {
 }
 
 fn main() -> u8 {
-  // A script can tell that a report didn't arrive.
+  // A script can tell whether its output arrived, and no library ends the program on its behalf.
   claim if io.write_stdout failed _ { result == 3 }
+  claim (result == 0) == (io.write_stdout returned _)
+  claim Exit.quit never called
 
   command = cli.read<Command>("leave") catch e { return cli.report(e) }
   report = answer(command) catch e {
