@@ -31,7 +31,7 @@ Build it with `stet build -o tmp/leave`.
 
 A period is one date or two, with both ends included. `:first` or `:second` after a date means that
 half of its working time. Breaks come longest first, then cheapest, then earliest. It exits with 1
-for dates that the file doesn't cover, 2 for a bad file or argument, and 3 if the report was lost.
+for dates that the file doesn't cover, 2 for a bad file or argument, and 3 if its output was lost.
 
 ## The office's file
 [examples/priya.json](examples/priya.json) has every field. Dates may be listed in any order.
@@ -82,7 +82,7 @@ These hold for every calendar, in any call that returns.
   They come longest first, then cheapest, then earliest. A break that couldn't be made longer is
   only left out if it overlaps a better suggestion, or the list is full of better ones.
 
-**The command** exits with 3 if writing its report fails.
+**The command** exits with 0 exactly when it has written its output, and with 3 if that write fails.
 
 ## What's only tested
 The proofs start from values, such as a `Pattern`, a `Period` and a `Search`, and stop at a `Quote`.

@@ -47,13 +47,23 @@ fn complain(exit_code: u8, message: Str) -> u8 {
   io.report(exit_code, "leave: {system.unquoted_line(message)}")
 }
 
+// Everything for standard output goes through here. It returns the exit code.
+fn deliver(output: Str) -> u8 {
+  io.write_stdout(output) catch e { return complain(3, "output was lost: {e}") }
+  0
+}
+
 fn main() -> u8 {
   // A script can tell whether its output arrived, and no library ends the program on its behalf.
   claim if io.write_stdout failed _ { result == 3 }
   claim (result == 0) == (io.write_stdout returned _)
   claim Exit.quit never called
 
-  command = cli.read<Command>("leave") catch e { return cli.report(e) }
+  command = cli.read<Command>("leave", prints_help: false) catch e {
+    if e.reason is :help { return deliver(e.help.map(line => "{line}\n").join("")) }
+    return cli.report(e)
+  }
+
   report = answer(command) catch e {
     return match e {
       quotes.OutsideCalendar(outside) => complain(1, "{outside}")
@@ -61,6 +71,5 @@ fn main() -> u8 {
     }
   }
 
-  io.write_stdout(report) catch e { return complain(3, "output was lost: {e}") }
-  0
+  deliver(report)
 }
