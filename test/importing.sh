@@ -11,6 +11,12 @@ stet new user tool empty
 cd user
 stet add "$project" office/leave
 
+# The user gets every public module, just as it was proved here.
+grep -lx 'pub module' "$project"/*.stet "$project"/src/*/*.stet > modules.txt
+while read -r module; do
+  cmp "$module" "deps/office.leave/${module##*/}"
+done < modules.txt
+
 cp "$project/examples/priya.json" src/
 sed 's|^import .*leave/|import office/leave/|' "$project/examples/easter.stet" > src/main.stet
 stet run src/main.stet > printed.txt
