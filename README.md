@@ -4,7 +4,7 @@ Works out how many hours a leave request takes from someone with an uneven worki
 finds the longest breaks that some hours could buy. It's a library, with a small command.
 
 ## The command
-Build it with `stet build -o tmp/leave`.
+Build it with `stet build src/leave/main.stet -o tmp/leave`.
 
     $ tmp/leave cost examples/priya.json 2027-03-25:second..2027-04-01
     Date            Part         Leave year   Cost  Why
@@ -45,8 +45,9 @@ for dates that the file doesn't cover, 2 for a bad file or argument, and 3 if it
 | `shutdowns` | Optional. Each has `dates`, such as `2027-12-24..2027-12-31`, and may have a `name` |
 
 ## The library
-It's in src/leave, and uses no files and no clock. [examples/easter.stet](examples/easter.stet) is
-a short program to start from.
+Add it to your project with `stet add DIR office/leave`, where DIR is this folder, and import its
+modules as in `import office/leave/quotes`. It uses no files and no clock.
+[examples/easter.stet](examples/easter.stet) is a short program to start from.
 
 - `office_files.read_calendar` reads that JSON, or `calendars.Calendar.new` takes the same as values.
 - `quotes.quote` cuts a request into pieces, and `minutes_by_year` totals them.

@@ -1,9 +1,9 @@
 // Uses the library without the command.
 
-import /src/leave/breaks { Search, suggest }
-import /src/leave/dates { Period }
-import /src/leave/office_files { read_calendar }
-import /src/leave/quotes { quote }
+import leave/breaks { Search, suggest }
+import leave/dates { Period }
+import leave/office_files { read_calendar }
+import leave/quotes { quote }
 
 const priya: Str = embed "priya.json"
 

@@ -18,7 +18,7 @@ while read -r module; do
 done < modules.txt
 
 cp "$project/examples/priya.json" src/
-sed 's|^import .*leave/|import office/leave/|' "$project/examples/easter.stet" > src/main.stet
+sed 's|^import leave/|import office/leave/|' "$project/examples/easter.stet" > src/main.stet
 stet run src/main.stet > printed.txt
 diff - printed.txt <<END
 690 minutes from 2026-04-01..2027-03-31

@@ -2,6 +2,10 @@
 # Runs the built program over every year that a date can have.
 set -e
 
+work=$(mktemp -d)
+trap 'rm -rf "$work"' EXIT
+cd "$work"
+
 day='["09:00-12:30", "13:00-17:00"]'
 cat > office.json <<END
 {

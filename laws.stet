@@ -5,7 +5,7 @@ pub module
 
 import ./calendars { Calendar }
 import ./dates { DateRange, Day, Period, day_of, first_half, second_half }
-import ./quotes { Piece, is_exact, is_fair, price, quote }
+import ./quotes { OutsideCalendar, Piece, is_exact, is_fair, price, quote }
 
 // Two adjoining requests are accepted together exactly when they are apart, and cost the same.
 pub fn splitting_keeps_the_total(calendar: Calendar, before: Period, after: Period) -> Bool {
@@ -19,7 +19,8 @@ pub fn splitting_keeps_the_total(calendar: Calendar, before: Period, after: Peri
 }
 
 // Booking the halves of a date separately charges each minute of its work exactly once.
-pub fn halves_share_no_minute(calendar: Calendar, day: Day) -> ProofOnly<Bool> {
+pub fn halves_share_no_minute(calendar: Calendar, day: Day) -> ProofOnly<Bool>
+    fails OutsideCalendar {
   require calendar.dates.has(day)
   claim succeeds and result
 
@@ -61,7 +62,8 @@ spec fn price_in_year(calendar: Calendar, year: DateRange, from: Int, to: Int) -
 }
 
 // A leave year pays for the half days of a request that are inside it, and for nothing else.
-pub fn paid_from_year(calendar: Calendar, period: Period, year: DateRange) -> Int {
+pub fn paid_from_year(calendar: Calendar, period: Period, year: DateRange) -> Int
+    fails OutsideCalendar {
   claim succeeds
     == (calendar.dates.has(day_of(period.first)) and calendar.dates.has(day_of(period.last)))
   claim if succeeds {
@@ -84,7 +86,7 @@ pub fn splitting_keeps_each_year(
   before: Period,
   after: Period,
   year: DateRange,
-) -> Bool {
+) -> Bool fails OutsideCalendar {
   require before.last + 1 == after.first
   claim if succeeds { result }
 

@@ -4,9 +4,9 @@ pub module
 
 import json { Json }
 import time { Date }
-import ./calendars { Calendar, Closure }
+import ./calendars { Calendar, CalendarError, Closure }
 import ./dates { DateRange }
-import ./patterns { Pattern, Rota, Week }
+import ./patterns { Pattern, Rota, RotaError, Week }
 import ./shifts { Hours, Shift }
 
 data OfficeFile is Json {
@@ -70,7 +70,7 @@ fn ShutdownEntry.closure(self) -> Closure {
 }
 
 // An unknown name is refused, since a misspelled weekday or list of holidays would change the cost.
-pub fn read_calendar(source: [u8]) -> Calendar {
+pub fn read_calendar(source: [u8]) -> Calendar fails json.Error | RotaError | CalendarError {
   file = json.decode_strict<OfficeFile>(source)
   Calendar(
     Rota(file.patterns.map(entry => entry.pattern())),

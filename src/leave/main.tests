@@ -2,7 +2,7 @@
 
 import server/scenarios { CommandResult, run_command, start_command, write_file }
 
-const priya: Str = embed "../examples/priya.json"
+const priya: Str = embed "../../examples/priya.json"
 
 fn with_files(scene: fn()) {
   scenarios.run(main, autostart: false, files: [("priya.json", priya), ("empty.json", "")], scene)

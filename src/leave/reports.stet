@@ -1,9 +1,9 @@
 // The text that the command prints.
 
 import unicode
+import leave/dates { Day, Part, date_of, weekday_index }
+import leave/quotes { Piece, Quote }
 import ./amounts { Amount }
-import ./leave/dates { Day, Part, date_of, weekday_index }
-import ./leave/quotes { Piece, Quote }
 
 const weekday_names: [Str; 7] = ["Mon", "Tue", "Wed", "Thu", "Fri", "Sat", "Sun"]
 

@@ -2,7 +2,7 @@ import ./dates { date_of }
 import ./examples { day, hours, range }
 import ./model { SmallDay, World }
 
-const priya: Str = embed "../../examples/priya.json"
+const priya: Str = embed "examples/priya.json"
 
 // Says why the example is refused once `from` is replaced in it.
 fn refusal(from: Str, to: Str) -> Text {

@@ -1,14 +1,14 @@
-// The command that drives the library in leave/.
+// The command that drives the library.
 
 import cli
 import io
 import system
+import leave/breaks
+import leave/calendars { Calendar }
+import leave/dates { DateRange, Period }
+import leave/office_files
+import leave/quotes
 import ./amounts { Amount }
-import ./leave/breaks
-import ./leave/calendars { Calendar }
-import ./leave/dates { DateRange, Period }
-import ./leave/office_files
-import ./leave/quotes
 import ./reports
 
 // Works out what leave costs. FILE is one person's calendar, in JSON. PERIOD is a date or two, and
