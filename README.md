@@ -85,6 +85,9 @@ These hold for every calendar, in any call that returns.
 
 **The command** exits with 0 exactly when it has written its output, and with 3 if that write fails.
 
+**No index, sum or conversion goes out of range** in the command, or in the library if a caller
+meets each `require` and `where`. That leaves out laws.stet, which is only there to be proved.
+
 ## What's only tested
 The proofs start from values, such as a `Pattern`, a `Period` and a `Search`, and stop at a `Quote`.
 What comes before and after is tested:
@@ -94,7 +97,8 @@ What comes before and after is tested:
 - That the command passes on its period, budget, blocked dates and count.
 - The printed reports, the order of their leave years, the reason given for a refusal, and the other
   exit codes.
-- That nothing panics. Indexes and arithmetic that aren't proved safe are checked at run time.
+- That std's calls don't panic, and nor does the one call of `panic`, which the file's reader could
+  only reach if it had skipped its check of the order of shifts.
 
 The claims could misstate a rule, so charges and the best break are also compared with a separate
 minute-by-minute model, on generated calendars.

@@ -2,6 +2,8 @@
 
 pub module
 
+must only panic explicitly
+
 part proofs/breaks
 
 import ./calendars { Calendar }

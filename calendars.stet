@@ -3,6 +3,8 @@
 
 pub module
 
+must only panic explicitly
+
 import ./dates { DateRange, Day, date_of, last_possible_day }
 import ./patterns { Rota }
 import ./shifts { Hours, minutes_per_day }

@@ -2,6 +2,8 @@
 
 pub module
 
+must only panic explicitly
+
 import time
 
 // A date, as the number of days since 1970-01-01. `Date.day_number()` gives one.

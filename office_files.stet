@@ -2,6 +2,8 @@
 
 pub module
 
+must only panic explicitly
+
 import json { Json }
 import time { Date }
 import ./calendars { Calendar, CalendarError, Closure }

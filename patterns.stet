@@ -2,6 +2,8 @@
 
 pub module
 
+must only panic explicitly
+
 import ./dates { Day, date_of, monday_of, week_number, weekday_index }
 import ./shifts { Hours }
 

@@ -2,9 +2,11 @@
 
 pub module
 
+must only panic explicitly
+
 import ./calendars { Calendar, Closure }
 import ./dates { DateRange, Day, Part, Period, day_of }
-import ./shifts { Hours }
+import ./shifts { Hours, minutes_per_day }
 
 pub type Status = charged(Hours) | not_working | closed(Closure)
 
@@ -18,7 +20,8 @@ pub fn Piece.charged(self) -> Hours {
 }
 
 // There's one piece for each date of the period, in order, and `minutes` is their total.
-pub data Quote { period: Period, pieces: List<Piece>, minutes: Int }
+pub data Quote { period: Period, pieces: List<Piece>, minutes: Size }
+  where pieces.size == day_of(period.last) - day_of(period.first) + 1
 
 // The calendar can't say what a date costs unless it has a pattern and a leave year for it.
 pub data OutsideCalendar { known: DateRange }
@@ -148,7 +151,7 @@ fn piece_on(calendar: Calendar, period: Period, day: Day) -> Piece {
 }
 
 // The minutes to take from each leave year that the request touches, earliest first.
-pub fn Quote.minutes_by_year(self) -> Map<DateRange, Int> {
+pub fn Quote.minutes_by_year(self) -> Map<DateRange, Size> {
   claim every year: DateRange {
     (result.get(year) else 0)
       == @pieces.sum(piece => if piece.leave_year == year { piece.charged().length() } else { 0 })
@@ -158,8 +161,10 @@ pub fn Quote.minutes_by_year(self) -> Map<DateRange, Int> {
     result.has(year) == @pieces.any(piece => piece.leave_year == year)
   }
 
-  var totals = Map<DateRange, Int>()
-  for piece in @pieces {
+  var totals = Map<DateRange, Size>()
+  for at, piece in @pieces {
+    invariant every year: DateRange { (totals.get(year) else 0) <= at * 2 * minutes_per_day }
+
     totals.get_or_insert(piece.leave_year, 0) += piece.charged().minutes()
   }
 

@@ -57,7 +57,7 @@ test "a request is refused if any of it has no pattern or no leave year" {
 test "charges the very minutes that the model does" (world: World, a: SmallHalf, b: SmallHalf) {
   request = period_between(a, b)
   answer = quote(world.calendar(), request)
-  var by_year = Map<DateRange, Int>()
+  var by_year = Map<DateRange, Size>()
   for date in -15..=14 {
     found = answer.pieces.filter(piece => piece.day == date)
     if 2 * date + 1 < request.first or request.last < 2 * date {

@@ -2,6 +2,8 @@
 
 pub module
 
+must only panic explicitly
+
 import ./dates { Part }
 
 pub const minutes_per_day = 1440
@@ -96,9 +98,17 @@ pub spec fn Hours.is_early(self, minute: Int) -> Bool {
 }
 
 pub fn Hours.minutes(self) -> Int {
-  claim result == @length() and result >= 0
+  claim result == @length() and 0 <= result <= 2 * minutes_per_day
 
+  proof work_fits_before_its_end(@shifts)
   @shifts.sum(shift => shift.minutes())
+}
+
+proof fn work_fits_before_its_end(shifts: [Shift]) {
+  require every at in 1..shifts.size { shifts[at - 1].end <= shifts[at].start }
+  claim length_of(shifts) <= (shifts.last()?.end else 0)
+
+  if shifts.size > 0 { work_fits_before_its_end(shifts[..shifts.size - 1]) }
 }
 
 // The first half gets the odd minute.

@@ -1,5 +1,7 @@
 // The command that drives the library.
 
+must only panic explicitly
+
 import cli
 import io
 import system

@@ -15,7 +15,7 @@ table part_title(part: Part) -> Str {
 
 fn weekday_name(day: Day) -> Str { weekday_names[weekday_index(day)] }
 fn day_text(day: Day) -> Text { "{weekday_name(day)} {date_of(day)}" }
-fn amount_text(minutes: Int) -> Text { "{Amount { minutes }}" }
+fn amount_text(minutes: Size) -> Text { "{Amount { minutes }}" }
 
 fn piece_row(piece: Piece) -> List<Text> {
   (cost, reason) = match piece.status {
