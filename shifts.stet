@@ -137,6 +137,8 @@ pub fn Hours.halves(self) -> (Hours, Hours) {
     invariant left >= 0 and length_of(first) + left == (@length() + 1) / 2
     invariant length_of(first) + length_of(second) == length_of(@shifts[..at])
     invariant left == 0 or second.is_empty()
+
+    // Each minute so far has gone to its own half, and to no other.
     invariant every minute: Int {
       covers(first, minute) == (covers(@shifts[..at], minute) and @is_early(minute))
         and covers(second, minute) == (covers(@shifts[..at], minute) and not @is_early(minute))

@@ -109,8 +109,9 @@ proof fn best_runs_are_best_breaks(
   prove every other: Period {
     if is_full(calendar, search, other) { accounts_for(calendar, search, periods, other) }
   } by {
-    // A full break is a full run, so the chosen runs account for it.
     slots_stand_for_half_days(calendar, search, slots, other)
+
+    // A full break is a full run, so the chosen runs account for it.
     full_breaks_are_full_runs(calendar, search, slots, other)
     spec from = other.first - start
     spec to = other.last + 1 - start
