@@ -40,7 +40,7 @@ for dates that the file doesn't cover, 2 for a bad file or argument, and 3 if it
 |-|-|
 | `leave_year_boundaries` | The first date of each leave year, and of the year after the last |
 | `patterns` | Each has `from`, the date when it takes over, and `weeks`, which repeat. `week_one` is any date in a week that uses the first of them, and is `from` by default |
-| a week | `mon` to `sun`, each a list of shifts in order, such as `09:00-12:30` or `22:00-06:00`. `+1` marks a time on the next date, as in `02:30+1-06:00+1`. A missing day is a day off |
+| a week | `mon` to `sun`, each a list of shifts in order, such as `09:00-12:30` or `22:00-06:00`. Times are on the 24-hour clock. `+1` marks a time on the next date, as in `02:30+1-06:00+1`. A missing day is a day off |
 | `holidays` | Optional. Each has a `date`, and may have a `name` |
 | `shutdowns` | Optional. Each has `dates`, such as `2027-12-24..2027-12-31`, and may have a `name` |
 

@@ -1,4 +1,4 @@
-import ./examples { full_timer, night_worker, period, range }
+import ./examples { calendar_of, full_timer, night_worker, pattern, period, range }
 import ./model { SmallDay, SmallHalf, World, period_between }
 
 fn suggested(calendar: Calendar, dates: Str, hours: Size, blocked: [Str] = []) -> List<Text> {
@@ -40,6 +40,20 @@ test "a blocked date breaks a break, even on a day off" {
 test "a night shift that runs into a blocked date isn't taken off" {
   expect suggested(night_worker(), "2027-03-01..2027-03-07", 16, ["2027-03-05"])
     == ["2027-03-01..2027-03-03 8h", "2027-03-06..2027-03-07 0h"]
+}
+
+test "nor is its first half, even if that ends before midnight" {
+  evenings = calendar_of([pattern("2026-01-05", ["|||18:00-02:00"])])
+  expect suggested(evenings, "2027-03-01..2027-03-05", 8, ["2027-03-05"])
+    == ["2027-03-01..2027-03-03 0h"]
+}
+
+test "a break may start on the date when a night shift ends" {
+  expect suggested(night_worker(), "2027-03-04..2027-03-07", 0) == ["2027-03-05..2027-03-07 0h"]
+}
+
+test "a break isn't trimmed to fit beside a better one" {
+  expect suggested(full_timer(), "2027-03-01..2027-03-14", 56) == ["2027-03-04..2027-03-14 56h"]
 }
 
 expect suggested(full_timer(), "2027-03-01..2027-03-05", 3).is_empty()

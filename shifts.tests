@@ -10,6 +10,7 @@ test "a shift may end at midnight, or run past it" {
   expect Shift.read(each("16:00-24:00", "16:00-00:00")) == Shift { start: 960, end: 1440 }
   expect Shift.read(each("22:00-06:00", "22:00-06:00+1")) == Shift { start: 1320, end: 1800 }
   expect Shift.read(each("02:30+1-06:00", "02:30+1-06:00+1")) == Shift { start: 1590, end: 1800 }
+  expect Shift.read("9:00-5:00") == Shift { start: 540, end: 1740 }
   expect Shift.read("08:00-08:00+1") == Shift { start: 480, end: 1920 }
 }
 
